@@ -1,0 +1,84 @@
+// One interpreter's day. An assignment is recorded here and nowhere else, so there's no room for a
+// second one. Every time is measured from the start of the worker.
+import ./roster
+
+pub type Activity =
+  | idle
+  | ringing(ticket: Text, until: Duration)
+  | accepted(ticket: Text)
+  | in_call(ticket: Text)
+
+pub type Interpreter {
+  pub readonly name: Text,
+  pub readonly languages: List<Text>,
+  pub readonly is_signed_in: Bool = false,
+  pub readonly activity: Activity = :idle,
+  pub readonly last_call_ended: Duration? = none,
+}
+
+pub fn Interpreter.new(entry: roster.Entry) -> Interpreter {
+  Interpreter { name: entry.name, languages: entry.languages }
+}
+
+pub fn Interpreter.speaks(self, language: Str) -> Bool { @languages.has(language) }
+
+pub fn Interpreter.is_free(self) -> Bool { @is_signed_in and @activity is :idle }
+
+pub fn Interpreter.assignment(self) -> Str? {
+  match @activity {
+    :ringing(ticket, _) | :accepted(ticket) | :in_call(ticket) => ticket
+    :idle => none
+  }
+}
+
+// Says whether they're kept for this ticket's call, which hasn't started.
+pub fn Interpreter.is_held_for(self, ticket: Str) -> Bool {
+  @is_rung_for(ticket) or @has_accepted(ticket)
+}
+
+pub fn Interpreter.is_rung_for(self, ticket: Str) -> Bool {
+  @activity is :ringing(held, _) and held == ticket
+}
+
+pub fn Interpreter.has_accepted(self, ticket: Str) -> Bool {
+  @activity is :accepted(held) and held == ticket
+}
+
+pub fn Interpreter.is_in_call_for(self, ticket: Str) -> Bool {
+  @activity is :in_call(held) and held == ticket
+}
+
+pub fn Interpreter.sign_in(edit self) { @is_signed_in = true }
+
+pub fn Interpreter.sign_out(edit self) { @is_signed_in = false }
+
+pub fn Interpreter.ring(edit self, ticket: Str, until: Duration) {
+  require @is_free()
+
+  @activity = :ringing(ticket, until)
+}
+
+pub fn Interpreter.accept(edit self, ticket: Str) {
+  require @is_rung_for(ticket)
+
+  @activity = :accepted(ticket)
+}
+
+pub fn Interpreter.release(edit self, ticket: Str) {
+  require @is_held_for(ticket)
+
+  @activity = :idle
+}
+
+pub fn Interpreter.start_call(edit self, ticket: Str) {
+  require @has_accepted(ticket)
+
+  @activity = :in_call(ticket)
+}
+
+pub fn Interpreter.end_call(edit self, now: Duration) {
+  require @activity is :in_call(_)
+
+  @activity = :idle
+  @last_call_ended = now
+}

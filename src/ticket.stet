@@ -1,0 +1,13 @@
+// A visitor's request for an interpreter.
+
+// The most urgent comes first.
+pub type Urgency = emergency | urgent | routine
+
+pub data Request { ticket: Text, language: Text, urgency: Urgency }
+
+// A request whose call hasn't started.
+pub data Ticket { id: Text, language: Text, urgency: Urgency }
+
+pub fn Ticket.new(request: Request) -> Ticket {
+  Ticket { id: request.ticket, language: request.language, urgency: request.urgency }
+}
