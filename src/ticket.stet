@@ -11,3 +11,7 @@ pub data Ticket { id: Text, language: Text, urgency: Urgency }
 pub fn Ticket.new(request: Request) -> Ticket {
   Ticket { id: request.ticket, language: request.language, urgency: request.urgency }
 }
+
+pub fn Ticket.request(self) -> Request {
+  Request { ticket: @id, language: @language, urgency: @urgency }
+}

@@ -1,0 +1,147 @@
+// The switchboard: who is waiting, who is being rung and who is in a call. It uses no ports. It's
+// told the time and the commands, and keeps a list of the events that follow from them.
+import ./interpreter { Interpreter }
+import ./matching { Team }
+import ./protocol { Command, Connection, Event, Refusal, Release, Unmet }
+import ./roster
+import ./ticket { Request, Ticket }
+
+pub data Limits { ring_time: Duration }
+
+pub type Board {
+  limits: Limits,
+  staff: List<Interpreter>,
+  queue: List<Ticket> = [],  // By urgency, and then by arrival.
+  calls: List<Text> = [],    // The tickets that are connected.
+  now: Duration = 0s,
+  events: List<Event> = [],
+}
+
+pub fn Board.new(entries: [roster.Entry], limits: Limits) -> Board {
+  Board { limits, staff: entries.map(entry => Interpreter.new(entry)) }
+}
+
+// Returns what has happened since the last time that it was asked.
+pub fn Board.take_events(edit self) -> List<Event> { replace(edit @events, []) }
+
+pub fn Board.handle_line(edit self, line: [u8], now: Duration) {
+  @advance(now)
+  {
+    if protocol.parse(line) is some(command) { @apply(command) }
+  } catch reason {
+    @events.push(protocol.refusal_of(line, reason))
+  }
+}
+
+pub fn Board.advance(edit self, now: Duration) { @now = now }
+
+// Closes every ticket, so that none is left without an outcome.
+pub fn Board.shut_down(edit self) {
+  while not @queue.is_empty() { @give_up(0, :shutdown, :shutdown) }
+  while not @calls.is_empty() { @end_call(0) }
+}
+
+fn Board.apply(edit self, command: Command) {
+  match command {
+    :request(request) => @enqueue(request)
+    :end(ticket) => @end_call(@calls.find(ticket) else fail Refusal.not_connected)
+    :sign_in(name) => @staff[@find_person(name)].sign_in()
+    :sign_out(name) => @sign_out(@find_person(name))
+    :accept(name, ticket) => @staff[@find_rung(name, ticket)].accept(ticket)
+  }
+
+  @dispatch()
+}
+
+fn Board.find_person(self, name: Str) -> Size {
+  @staff.find_where(person => person.name == name) else fail Refusal.unknown_interpreter
+}
+
+fn Board.find_rung(self, name: Str, ticket: Str) -> Size {
+  person = @find_person(name)
+  if not @staff[person].is_rung_for(ticket) { fail Refusal.not_ringing }
+  person
+}
+
+fn Board.find_queued(self, id: Str) -> Size? { @queue.find_where(ticket => ticket.id == id) }
+
+fn Board.enqueue(edit self, request: Request) {
+  if request.language == roster.thai { fail Refusal.thai_requested }
+  if @find_queued(request.ticket) is not none or @calls.has(request.ticket) {
+    fail Refusal.ticket_in_use
+  }
+
+  place = @queue.partition_point(ticket => Int(ticket.urgency) <= Int(request.urgency))
+  @queue.insert(place, Ticket.new(request))
+  @events.push(:queued(request))
+}
+
+// Someone who signs out during a call finishes it.
+fn Board.sign_out(edit self, person: Size) {
+  if @staff[person].activity is :ringing(ticket, _) | :accepted(ticket) {
+    @release(person, ticket, :signed_out)
+  }
+
+  @staff[person].sign_out()
+}
+
+fn Board.release(edit self, person: Size, ticket: Str, reason: Release) {
+  @staff[person].release(ticket)
+  @events.push(:released(@staff[person].name, ticket, reason))
+}
+
+fn Board.give_up(edit self, place: Size, reason: Unmet, told: Release) {
+  ticket = @queue.remove(place)
+  for person in 0..@staff.size {
+    if @staff[person].is_held_for(ticket.id) { @release(person, ticket.id, told) }
+  }
+
+  @events.push(:unmet(ticket.request(), reason))
+}
+
+fn Board.end_call(edit self, call: Size) {
+  ticket = @calls.remove(call)
+  @events.push(:ended(ticket))
+  for edit person in @staff {
+    if person.is_in_call_for(ticket) { person.end_call(@now) }
+  }
+}
+
+// Gives each ticket in turn the best team that's left, and connects those whose teams have
+// accepted.
+fn Board.dispatch(edit self) {
+  var place = 0
+  while place < @queue.size {
+    if matching.choose_team(@staff, @queue[place]) is some(team) {
+      if team.members().all(person => @staff[person].has_accepted(@queue[place].id)) {
+        @connect(place, team)
+        continue
+      }
+
+      @ring(place, team)
+    }
+
+    place += 1
+  }
+}
+
+fn Board.ring(edit self, place: Size, team: Team) {
+  for member in team.members() {
+    edit person = @staff[member]
+    if person.is_free() {
+      person.ring(@queue[place].id, @now + @limits.ring_time)
+      @events.push(:ring(person.name, @queue[place].request()))
+    }
+  }
+}
+
+fn Board.connect(edit self, place: Size, team: Team) {
+  ticket = @queue.remove(place)
+  for person in team.members() { @staff[person].start_call(ticket.id) }
+  connection: Connection = match team {
+    :direct(person) => :direct(@staff[person].name)
+  }
+
+  @calls.push(ticket.id)
+  @events.push(:connected(ticket.request(), connection))
+}

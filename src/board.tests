@@ -1,0 +1,74 @@
+const limits = Limits { ring_time: 20s }
+
+// Everyone is signed in. In these tests, commas separate lines.
+fn board_of(lines: Str) -> Board {
+  var board = Board.new(roster.parse(lines.replace(",", "\n")), limits)
+  for edit person in board.staff { person.sign_in() }
+  board
+}
+
+fn Board.heard(edit self) -> Text { @take_events().map(event => event.line()).join(", ") }
+
+fn Board.send(edit self, lines: Str) -> Text {
+  for line in lines.split(',') { @handle_line(line, @now) }
+  @heard()
+}
+
+test "a call starts when its interpreter accepts, and they're free again when it ends" {
+  var board = board_of("ann th my")
+  expect board.send("request A my routine") == "queued A my routine, ring ann A my routine"
+  expect board.send("request B my routine") == "queued B my routine"
+  expect board.send("accept ann A") == "connected A my routine direct ann"
+  expect board.send("end A") == "ended A, ring ann B my routine"
+}
+
+test "the most urgent ticket goes first, and then the oldest" {
+  var board = board_of("ann th my")
+  _ = board.send("out ann, request A my routine, request B my urgent, request C my urgent")
+  expect board.send("request D my emergency, in ann")
+    == "queued D my emergency, ring ann D my emergency"
+  expect board.send("accept ann D, end D").ends_with("ring ann B my urgent")
+  expect board.send("accept ann B, end B").ends_with("ring ann C my urgent")
+  expect board.send("accept ann C, end C").ends_with("ring ann A my routine")
+}
+
+test "a ticket that has to wait doesn't hold up one for another language" {
+  var board = board_of("ann th my, bo th en")
+  expect board.send("out ann, request A my emergency, request B en routine")
+    == "queued A my emergency, queued B en routine, ring bo B en routine"
+}
+
+test "signing out passes a ring on, but doesn't cut a call short" {
+  var board = board_of("ann th my, bo th my")
+  _ = board.send("request A my routine")
+  expect board.send("out ann") == "released ann A signed_out, ring bo A my routine"
+  _ = board.send("accept bo A, request B my routine")
+  expect board.send("out bo") == ""
+  expect board.send("end A") == "ended A"
+}
+
+test "a command that doesn't fit is refused, and changes nothing" {
+  var board = board_of("ann th my, bo th en")
+  _ = board.send("request A my routine, request B en routine, accept bo B")
+  (line, reason) = each(
+    ("request A en urgent", "ticket_in_use"),
+    ("request B en urgent", "ticket_in_use"),
+    ("request C TH urgent", "thai_requested"),
+    ("accept bo A", "not_ringing"),
+    ("accept bo B", "not_ringing"),
+    ("accept ann B", "not_ringing"),
+    ("in cy", "unknown_interpreter"),
+    ("end A", "not_connected"),
+  )
+  before = copy board
+  expect board.send(line) == "refused {reason} {line}"
+  expect board == before
+}
+
+test "shutting down gives every ticket an outcome" {
+  var board = board_of("ann th my, bo th en")
+  _ = board.send("request A my routine, request B en routine, accept bo B, request C en urgent")
+  board.shut_down()
+  expect board.heard()
+    == "unmet C en urgent shutdown, released ann A shutdown, unmet A my routine shutdown, ended B"
+}

@@ -1,0 +1,83 @@
+// The lines that the worker reads and writes.
+import ./roster
+import ./ticket { Request, Urgency }
+
+pub type Command =
+  | request(Request)
+  | end(ticket: Text)
+  | sign_in(name: Text)
+  | sign_out(name: Text)
+  | accept(name: Text, ticket: Text)
+
+// Why a line was refused. A refused line changes nothing.
+pub type Refusal =
+  | unreadable
+  | unknown_command
+  | unknown_urgency
+  | thai_requested
+  | ticket_in_use
+  | not_connected
+  | unknown_interpreter
+  | not_ringing
+
+pub type Connection = direct(name: Text)
+
+pub type Release = signed_out | shutdown
+
+pub type Unmet = shutdown
+
+pub type Event =
+  | queued(Request)
+  | ring(name: Text, Request)
+  | released(name: Text, ticket: Text, Release)
+  | connected(Request, Connection)
+  | ended(ticket: Text)
+  | unmet(Request, Unmet)
+  | refused(Refusal, line: Text)
+
+// Returns none for a blank line.
+pub fn parse(line: [u8]) -> Command? {
+  text = line.utf8() else fail Refusal.unreadable
+  words = text.words().list()
+  if not words.all(word => roster.is_printable(word)) { fail Refusal.unreadable }
+
+  match words {
+    [] => none
+    ["request", ticket, language, urgency] => :request(Request {
+      ticket,
+      language: roster.language_from(language),
+      urgency: Urgency.from_name(urgency) else fail Refusal.unknown_urgency,
+    })
+    ["end", ticket] => :end(ticket)
+    ["in", name] => :sign_in(name)
+    ["out", name] => :sign_out(name)
+    ["accept", name, ticket] => :accept(name, ticket)
+    else => fail Refusal.unknown_command
+  }
+}
+
+// The event repeats the line, so that its sender can tell which one it was.
+pub fn refusal_of(line: [u8], reason: Refusal) -> Event {
+  var shown = ""
+  for char in line.utf8_lossy().words().list().join(" ").chars {
+    shown.push_char(if char.is_unsafe_to_print() { '?' } else { char })
+  }
+
+  :refused(reason, shown)
+}
+
+fn describe(request: Request) -> Text {
+  "{request.ticket} {request.language} {request.urgency.name}"
+}
+
+pub fn Event.line(self) -> Text {
+  match self {
+    :queued(request) => "queued {describe(request)}"
+    :ring(name, request) => "ring {name} {describe(request)}"
+    :released(name, ticket, reason) => "released {name} {ticket} {reason.name}"
+    :connected(request, :direct(name)) => "connected {describe(request)} direct {name}"
+    :ended(ticket) => "ended {ticket}"
+    :unmet(request, reason) => "unmet {describe(request)} {reason.name}"
+    :refused(reason, line) => "refused {reason.name} {line}"
+  }
+}
