@@ -27,6 +27,7 @@ pub type Release = signed_out | shutdown
 pub type Unmet = shutdown
 
 pub type Event =
+  | started
   | queued(Request)
   | ring(name: Text, Request)
   | released(name: Text, ticket: Text, Release)
@@ -72,6 +73,7 @@ fn describe(request: Request) -> Text {
 
 pub fn Event.line(self) -> Text {
   match self {
+    :started => "started"
     :queued(request) => "queued {describe(request)}"
     :ring(name, request) => "ring {name} {describe(request)}"
     :released(name, ticket, reason) => "released {name} {ticket} {reason.name}"

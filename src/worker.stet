@@ -1,0 +1,77 @@
+// Runs the board against standard input, the clock, the log and standard output.
+import io
+import streams
+import system
+import tasks
+import time
+import ./board { Board }
+import ./protocol { Event }
+
+pub type Failure = input(Text) | log(io.Error) | output(io.Error)
+
+pub fn Failure.message(self) -> Text {
+  match self {
+    :input(cause) => "can't read the input: {cause}"
+    :log(error) => "can't keep the log: {error}"
+    :output(error) => "can't write the output: {error}"
+  }
+}
+
+// Returns when the input ends or the task is canceled. Unless the log itself has failed, every
+// ticket has an outcome there by then.
+pub fn run(edit board: Board, log: Path) {
+  {
+    publish([:started], log)
+    serve(edit board, log)
+  } catch failure {
+    // A log with a gap in it would mislead, so nothing is added after a failed write.
+    if failure is not :log(_) {
+      board.shut_down()
+      record(lines_for(board.take_events()), log)
+    }
+
+    fail failure
+  }
+
+  board.shut_down()
+  publish(board.take_events(), log)
+}
+
+fn serve(edit board: Board, log: Path) {
+  started = Clock.monotonic()
+  var lines = streams.LineReader.new(system.no_limit), has_ended = false
+  while not has_ended and not tasks.is_canceled() {
+    var chunk = List<u8>()
+    match Stdin.read(64 * 1024) {
+      :ok(bytes) => chunk = bytes
+      :closed => has_ended = true
+      :timed_out | :canceled => {}
+      :failed(cause) => fail Failure.input("{cause}")
+      :malformed => fail Failure.input("the read broke")
+    }
+
+    now = Clock.monotonic() - started
+    while lines.next_from_buffer(edit chunk, has_ended) catch _ { panic("lines have no limit") } {
+      board.handle_line(lines.line(), now)
+    }
+
+    publish(board.take_events(), log)
+  }
+}
+
+// The log comes first, so that nobody acts on something that it doesn't have.
+fn publish(events: [Event], log: Path) {
+  if events.is_empty() { return }
+  lines = lines_for(events)
+  record(lines, log)
+  as_cleanup(() => io.write_stdout(lines)) catch e { fail Failure.output(e) }
+}
+
+fn record(lines: Str, log: Path) {
+  tasks.uncanceled(forever, () => io.append_lines(log, lines)) catch e { fail Failure.log(e) }
+}
+
+fn lines_for(events: [Event]) -> Text {
+  stamp = time.format_ms(Clock.now())
+  events.map(event => "{stamp} {event.line()}\n").join("")
+}
