@@ -6,7 +6,7 @@ import ./protocol { Command, Connection, Event, Refusal, Release, Unmet }
 import ./roster
 import ./ticket { Request, Ticket }
 
-pub data Limits { ring_time: Duration }
+pub data Limits { ring_time: Duration, max_wait: Duration }
 
 pub type Board {
   limits: Limits,
@@ -33,11 +33,32 @@ pub fn Board.handle_line(edit self, line: [u8], now: Duration) {
   }
 }
 
-pub fn Board.advance(edit self, now: Duration) { @now = now }
+// The next time at which something will happen without a command.
+pub fn Board.next_deadline(self) -> Duration? {
+  (@queue.map(ticket => ticket.deadline) + @staff.filter_map(person => person.deadline())).min()
+}
+
+// Whatever has come due happens now, however late that is, so a new ring always gets its full time.
+pub fn Board.advance(edit self, now: Duration) {
+  @now = now
+  if @next_deadline() is some(deadline) and deadline <= now {
+    while @queue.find_where(ticket => ticket.deadline <= now) is some(place) {
+      @give_up(place, :timed_out)
+    }
+
+    for person in 0..@staff.size {
+      if @staff[person].activity is :ringing(ticket, until) and until <= now {
+        @miss_ring(person, ticket)
+      }
+    }
+
+    @dispatch()
+  }
+}
 
 // Closes every ticket, so that none is left without an outcome.
 pub fn Board.shut_down(edit self) {
-  while not @queue.is_empty() { @give_up(0, :shutdown, :shutdown) }
+  while not @queue.is_empty() { @give_up(0, :shutdown) }
   while not @calls.is_empty() { @end_call(0) }
 }
 
@@ -72,7 +93,7 @@ fn Board.enqueue(edit self, request: Request) {
   }
 
   place = @queue.partition_point(ticket => Int(ticket.urgency) <= Int(request.urgency))
-  @queue.insert(place, Ticket.new(request))
+  @queue.insert(place, Ticket.new(request, @now + @limits.max_wait))
   @events.push(:queued(request))
 }
 
@@ -85,15 +106,22 @@ fn Board.sign_out(edit self, person: Size) {
   @staff[person].sign_out()
 }
 
+fn Board.miss_ring(edit self, person: Size, ticket: Str) {
+  @release(person, ticket, :unanswered)
+  @queue[@find_queued(ticket) else panic("a ring is for a queued ticket")].missed.add(person)
+  @staff[person].count_missed_ring()
+  if not @staff[person].is_signed_in { @events.push(:away(@staff[person].name)) }
+}
+
 fn Board.release(edit self, person: Size, ticket: Str, reason: Release) {
   @staff[person].release(ticket)
   @events.push(:released(@staff[person].name, ticket, reason))
 }
 
-fn Board.give_up(edit self, place: Size, reason: Unmet, told: Release) {
+fn Board.give_up(edit self, place: Size, reason: Unmet) {
   ticket = @queue.remove(place)
   for person in 0..@staff.size {
-    if @staff[person].is_held_for(ticket.id) { @release(person, ticket.id, told) }
+    if @staff[person].is_held_for(ticket.id) { @release(person, ticket.id, :closed) }
   }
 
   @events.push(:unmet(ticket.request(), reason))
@@ -112,7 +140,7 @@ fn Board.end_call(edit self, call: Size) {
 fn Board.dispatch(edit self) {
   var place = 0
   while place < @queue.size {
-    if matching.choose_team(@staff, @queue[place]) is some(team) {
+    if @find_team(place) is some(team) {
       if team.members().all(person => @staff[person].has_accepted(@queue[place].id)) {
         @connect(place, team)
         continue
@@ -123,6 +151,15 @@ fn Board.dispatch(edit self) {
 
     place += 1
   }
+}
+
+// Those who missed the ring get another as soon as there's nobody else to try. If they were left
+// free, a less urgent ticket could take them.
+fn Board.find_team(edit self, place: Size) -> Team? {
+  team = matching.choose_team(@staff, @queue[place])
+  if team is not none or @queue[place].missed.is_empty() { return team }
+  @queue[place].missed.clear()
+  matching.choose_team(@staff, @queue[place])
 }
 
 fn Board.ring(edit self, place: Size, team: Team) {

@@ -1,4 +1,4 @@
-const limits = Limits { ring_time: 20s }
+const limits = Limits { ring_time: 20s, max_wait: 15m }
 
 // Everyone is signed in. In these tests, commas separate lines.
 fn board_of(lines: Str) -> Board {
@@ -11,6 +11,11 @@ fn Board.heard(edit self) -> Text { @take_events().map(event => event.line()).jo
 
 fn Board.send(edit self, lines: Str) -> Text {
   for line in lines.split(',') { @handle_line(line, @now) }
+  @heard()
+}
+
+fn Board.wait(edit self, time: Duration) -> Text {
+  @advance(@now + time)
   @heard()
 }
 
@@ -70,5 +75,44 @@ test "shutting down gives every ticket an outcome" {
   _ = board.send("request A my routine, request B en routine, accept bo B, request C en urgent")
   board.shut_down()
   expect board.heard()
-    == "unmet C en urgent shutdown, released ann A shutdown, unmet A my routine shutdown, ended B"
+    == "unmet C en urgent shutdown, released ann A closed, unmet A my routine shutdown, ended B"
+}
+
+test "an unanswered ring moves on, and a late answer is refused" {
+  var board = board_of("ann th my, bo th my")
+  _ = board.send("request A my routine")
+  expect board.next_deadline() == 20s
+  expect board.wait(20s - 1us) == ""
+  expect board.wait(1us) == "released ann A unanswered, ring bo A my routine"
+  expect board.send("accept ann A") == "refused not_ringing accept ann A"
+  expect board.wait(20s) == "released bo A unanswered, ring ann A my routine"
+}
+
+test "an emergency keeps its only interpreter, though they miss a ring" {
+  var board = board_of("ann th my")
+  _ = board.send("request A my emergency, request B my routine")
+  expect board.wait(20s) == "released ann A unanswered, ring ann A my emergency"
+}
+
+test "three missed rings in a row sign someone out" {
+  var board = board_of("ann th my")
+  _ = board.send("request A my routine, request B my routine")
+  for _ in 0..2 { _ = board.wait(20s) }
+  _ = board.send("accept ann A, end A")
+  for _ in 0..2 {
+    expect board.wait(20s) == "released ann B unanswered, ring ann B my routine"
+  }
+
+  expect board.wait(20s) == "released ann B unanswered, away ann"
+  expect board.send("in ann") == "ring ann B my routine"
+  expect board.wait(20s) == "released ann B unanswered, ring ann B my routine"
+}
+
+test "a ticket that waits too long is unmet, but a call may go on" {
+  var board = board_of("ann th my, bo th en")
+  _ = board.send("out ann, request A my routine, request B en routine, accept bo B")
+  expect board.wait(15m - 1s) == ""
+  _ = board.send("in ann")
+  expect board.wait(1s) == "released ann A closed, unmet A my routine timed_out"
+  expect board.next_deadline() is none
 }

@@ -2,6 +2,9 @@
 // second one. Every time is measured from the start of the worker.
 import ./roster
 
+// Someone who misses this many rings in a row has probably walked away.
+const max_missed_rings = 3
+
 pub type Activity =
   | idle
   | ringing(ticket: Text, until: Duration)
@@ -14,6 +17,7 @@ pub type Interpreter {
   pub readonly is_signed_in: Bool = false,
   pub readonly activity: Activity = :idle,
   pub readonly last_call_ended: Duration? = none,
+  missed_rings: Int = 0,
 }
 
 pub fn Interpreter.new(entry: roster.Entry) -> Interpreter {
@@ -48,7 +52,18 @@ pub fn Interpreter.is_in_call_for(self, ticket: Str) -> Bool {
   @activity is :in_call(held) and held == ticket
 }
 
-pub fn Interpreter.sign_in(edit self) { @is_signed_in = true }
+// When their activity will change by itself.
+pub fn Interpreter.deadline(self) -> Duration? {
+  match @activity {
+    :ringing(_, until) => until
+    :idle | :accepted(_) | :in_call(_) => none
+  }
+}
+
+pub fn Interpreter.sign_in(edit self) {
+  @is_signed_in = true
+  @missed_rings = 0
+}
 
 pub fn Interpreter.sign_out(edit self) { @is_signed_in = false }
 
@@ -62,6 +77,13 @@ pub fn Interpreter.accept(edit self, ticket: Str) {
   require @is_rung_for(ticket)
 
   @activity = :accepted(ticket)
+  @missed_rings = 0
+}
+
+// Signs them out if they've missed too many.
+pub fn Interpreter.count_missed_ring(edit self) {
+  @missed_rings += 1
+  if @missed_rings >= max_missed_rings { @sign_out() }
 }
 
 pub fn Interpreter.release(edit self, ticket: Str) {

@@ -16,12 +16,14 @@ data Options {
   roster: cli.File,         // the interpreters, one on each line: a name and their languages
   log_folder: cli.File,     // where to keep calls.log
   ring_time: Period = 20s,  // how long to ring someone before moving on
+  max_wait: Period = 15m,   // how long a ticket may wait before it's unmet
 }
 
 Options is cli.Cli {
   roster as "--roster FILE"
   log_folder as "--log-folder FOLDER"
   ring_time as "--ring-time TIME"
+  max_wait as "--max-wait TIME"
 }
 
 type Period = Duration where it > 0s, "must be more than 0s"
@@ -47,7 +49,8 @@ fn start(options: Options) -> u8 {
     )
   }
 
-  var board = Board.new(entries, Limits { ring_time: options.ring_time })
+  var board =
+    Board.new(entries, Limits { ring_time: options.ring_time, max_wait: options.max_wait })
   worker.run(edit board, "{folder}/calls.log") catch e { return report(1, e.message()) }
   0
 }

@@ -111,3 +111,23 @@ test "a bad roster or option stops it from starting" with scenarios {
     expect run_command("{arguments} --ring-time 0s").exit_code == 2
   })
 }
+
+test "several rings and waits run out side by side, with no input" with scenarios {
+  with_worker(() => {
+    process = start_command("{arguments} --ring-time 10s --max-wait 15s")
+    send(process, "in ann, in bo, request A my urgent")
+    wait(2s)
+    send(process, "request B en routine")
+    wait(1m)
+    expect process.stdout().lines()[5..].map(line => "{line[17..19]}{line[24..]}") == [
+      "10 released ann A unanswered",
+      "10 ring ann A my urgent",
+      "12 released bo B unanswered",
+      "12 ring bo B en routine",
+      "15 released ann A closed",
+      "15 unmet A my urgent timed_out",
+      "17 released bo B closed",
+      "17 unmet B en routine timed_out",
+    ]
+  })
+}

@@ -53,15 +53,15 @@ fn cost_of(person: Interpreter, language: Str, supplies: Map<Text, Supply>) -> C
   }
 }
 
-fn is_available(person: Interpreter, ticket: Ticket) -> Bool {
-  person.is_free() or person.is_held_for(ticket.id)
+fn is_available(person: Interpreter, at: Size, ticket: Ticket) -> Bool {
+  (person.is_free() and not ticket.missed.has(at)) or person.is_held_for(ticket.id)
 }
 
 // Whoever is already held for the ticket keeps it, so that a ring isn't cut short for a better one.
 pub fn choose_team(staff: [Interpreter], ticket: Ticket) -> Team? {
   var direct = List<Size>()
   for at, person in staff {
-    if is_available(person, ticket) and person.speaks(ticket.language) and person.speaks(thai) {
+    if is_available(person, at, ticket) and person.speaks(ticket.language) and person.speaks(thai) {
       direct.push(at)
     }
   }

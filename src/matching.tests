@@ -9,7 +9,7 @@ fn staff_of(lines: Str) -> List<Interpreter> {
 }
 
 fn ticket_for(language: Str) -> Ticket {
-  Ticket.new(Request { ticket: "T", language, urgency: :routine })
+  Ticket.new(Request { ticket: "T", language, urgency: :routine }, 15m)
 }
 
 fn chosen(staff: [Interpreter], language: Str) -> Text {

@@ -22,15 +22,16 @@ pub type Refusal =
 
 pub type Connection = direct(name: Text)
 
-pub type Release = signed_out | shutdown
+pub type Release = unanswered | signed_out | closed
 
-pub type Unmet = shutdown
+pub type Unmet = timed_out | shutdown
 
 pub type Event =
   | started
   | queued(Request)
   | ring(name: Text, Request)
   | released(name: Text, ticket: Text, Release)
+  | away(name: Text)
   | connected(Request, Connection)
   | ended(ticket: Text)
   | unmet(Request, Unmet)
@@ -77,6 +78,7 @@ pub fn Event.line(self) -> Text {
     :queued(request) => "queued {describe(request)}"
     :ring(name, request) => "ring {name} {describe(request)}"
     :released(name, ticket, reason) => "released {name} {ticket} {reason.name}"
+    :away(name) => "away {name}"
     :connected(request, :direct(name)) => "connected {describe(request)} direct {name}"
     :ended(ticket) => "ended {ticket}"
     :unmet(request, reason) => "unmet {describe(request)} {reason.name}"

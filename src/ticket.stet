@@ -6,10 +6,17 @@ pub type Urgency = emergency | urgent | routine
 pub data Request { ticket: Text, language: Text, urgency: Urgency }
 
 // A request whose call hasn't started.
-pub data Ticket { id: Text, language: Text, urgency: Urgency }
+pub data Ticket {
+  id: Text,
+  language: Text,
+  urgency: Urgency,
+  deadline: Duration,
+  // Those who didn't answer. They wait until the others have been tried.
+  missed: Set<Size> = Set(),
+}
 
-pub fn Ticket.new(request: Request) -> Ticket {
-  Ticket { id: request.ticket, language: request.language, urgency: request.urgency }
+pub fn Ticket.new(request: Request, deadline: Duration) -> Ticket {
+  Ticket { id: request.ticket, language: request.language, urgency: request.urgency, deadline }
 }
 
 pub fn Ticket.request(self) -> Request {

@@ -41,8 +41,11 @@ fn serve(edit board: Board, log: Path) {
   started = Clock.monotonic()
   var lines = streams.LineReader.new(system.no_limit), has_ended = false
   while not has_ended and not tasks.is_canceled() {
+    quiet_time = board.next_deadline().map(due => due - (Clock.monotonic() - started)) else forever
+    (input, _) = tasks.race(() => Stdin.read(64 * 1024), () => tasks.sleep(max(quiet_time, 0s)))
+
     var chunk = List<u8>()
-    match Stdin.read(64 * 1024) {
+    match take input {
       :ok(bytes) => chunk = bytes
       :closed => has_ended = true
       :timed_out | :canceled => {}
@@ -51,6 +54,7 @@ fn serve(edit board: Board, log: Path) {
     }
 
     now = Clock.monotonic() - started
+    board.advance(now)
     while lines.next_from_buffer(edit chunk, has_ended) catch _ { panic("lines have no limit") } {
       board.handle_line(lines.line(), now)
     }

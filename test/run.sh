@@ -13,16 +13,16 @@ await() {
   exit 1
 }
 
-printf 'ann th my\n' > roster
+printf 'ann th my\nbo th my\n' > roster
 mkfifo in
 : > out
-"$PROGRAM" --roster roster --log-folder log < in > out &
+"$PROGRAM" --roster roster --log-folder log --ring-time 2s < in > out &
 worker=$!
 exec 3> in
 
-printf 'in ann\nrequest A my urgent\naccept ann A\nrequest B my routine\n' >&3
+printf 'in ann\nin bo\nrequest A my urgent\naccept ann A\nrequest B my routine\n' >&3
 await 'connected A my urgent direct ann'
-await 'queued B my routine'
+await 'released bo B unanswered'
 
 kill -TERM "$worker"
 code=0
