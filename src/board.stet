@@ -65,10 +65,12 @@ pub fn Board.shut_down(edit self) {
 fn Board.apply(edit self, command: Command) {
   match command {
     :request(request) => @enqueue(request)
+    :withdraw(ticket) => @withdraw(ticket)
     :end(ticket) => @end_call(@calls.find(ticket) else fail Refusal.not_connected)
     :sign_in(name) => @staff[@find_person(name)].sign_in()
     :sign_out(name) => @sign_out(@find_person(name))
     :accept(name, ticket) => @staff[@find_rung(name, ticket)].accept(ticket)
+    :decline(name, ticket) => @decline(@find_person(name), ticket)
   }
 
   @dispatch()
@@ -86,6 +88,10 @@ fn Board.find_rung(self, name: Str, ticket: Str) -> Size {
 
 fn Board.find_queued(self, id: Str) -> Size? { @queue.find_where(ticket => ticket.id == id) }
 
+fn Board.place_of_rung(self, id: Str) -> Size {
+  @find_queued(id) else panic("people are only rung for a queued ticket")
+}
+
 fn Board.enqueue(edit self, request: Request) {
   if request.language == roster.thai { fail Refusal.thai_requested }
   if @find_queued(request.ticket) is not none or @calls.has(request.ticket) {
@@ -95,6 +101,22 @@ fn Board.enqueue(edit self, request: Request) {
   place = @queue.partition_point(ticket => Int(ticket.urgency) <= Int(request.urgency))
   @queue.insert(place, Ticket.new(request, @now + @limits.max_wait))
   @events.push(:queued(request))
+  if not matching.can_ever_serve(@staff, @queue[place]) { @give_up(place, :no_interpreter) }
+}
+
+fn Board.withdraw(edit self, ticket: Str) {
+  if @find_queued(ticket) is some(place) { return @give_up(place, :withdrawn) }
+  @end_call(@calls.find(ticket) else fail Refusal.unknown_ticket)
+}
+
+fn Board.decline(edit self, person: Size, ticket: Str) {
+  if not @staff[person].is_held_for(ticket) { fail Refusal.not_ringing }
+  @release(person, ticket, :declined)
+  @staff[person].forget_missed_rings()
+
+  place = @place_of_rung(ticket)
+  @queue[place].declined.add(person)
+  if not matching.can_ever_serve(@staff, @queue[place]) { @give_up(place, :declined) }
 }
 
 // Someone who signs out during a call finishes it.
@@ -108,7 +130,7 @@ fn Board.sign_out(edit self, person: Size) {
 
 fn Board.miss_ring(edit self, person: Size, ticket: Str) {
   @release(person, ticket, :unanswered)
-  @queue[@find_queued(ticket) else panic("a ring is for a queued ticket")].missed.add(person)
+  @queue[@place_of_rung(ticket)].missed.add(person)
   @staff[person].count_missed_ring()
   if not @staff[person].is_signed_in { @events.push(:away(@staff[person].name)) }
 }

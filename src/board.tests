@@ -63,6 +63,8 @@ test "a command that doesn't fit is refused, and changes nothing" {
     ("accept bo B", "not_ringing"),
     ("accept ann B", "not_ringing"),
     ("in cy", "unknown_interpreter"),
+    ("decline bo B", "not_ringing"),
+    ("withdraw C", "unknown_ticket"),
     ("end A", "not_connected"),
   )
   before = copy board
@@ -115,4 +117,37 @@ test "a ticket that waits too long is unmet, but a call may go on" {
   _ = board.send("in ann")
   expect board.wait(1s) == "released ann A closed, unmet A my routine timed_out"
   expect board.next_deadline() is none
+}
+
+test "a withdrawn ticket frees its interpreter, whether ringing or in the call" {
+  var board = board_of("ann th my")
+  _ = board.send("request A my routine, request B my routine, request C my routine")
+  expect board.send("withdraw A")
+    == "released ann A closed, unmet A my routine withdrawn, ring ann B my routine"
+  _ = board.send("accept ann B")
+  expect board.send("withdraw B") == "ended B, ring ann C my routine"
+  expect board.send("request A my routine, withdraw A")
+    == "queued A my routine, unmet A my routine withdrawn"
+}
+
+test "whoever declines isn't rung for that ticket again" {
+  var board = board_of("ann th my, bo th my")
+  _ = board.send("request A my routine")
+  expect board.send("decline ann A") == "released ann A declined, ring bo A my routine"
+  expect board.wait(20s) == "released bo A unanswered, ring bo A my routine"
+  expect board.send("decline bo A") == "released bo A declined, unmet A my routine declined"
+}
+
+test "a decline shows that someone is still there" {
+  var board = board_of("ann th my")
+  _ = board.send("request A my routine, request B my routine")
+  for _ in 0..2 { _ = board.wait(20s) }
+  _ = board.send("decline ann A")
+  expect board.wait(20s) == "released ann B unanswered, ring ann B my routine"
+}
+
+test "the desk hears at once if nobody on the roster could help" {
+  var board = board_of("ann th my")
+  expect board.send("request A km emergency")
+    == "queued A km emergency, unmet A km emergency no_interpreter"
 }

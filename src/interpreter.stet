@@ -80,6 +80,8 @@ pub fn Interpreter.accept(edit self, ticket: Str) {
   @missed_rings = 0
 }
 
+pub fn Interpreter.forget_missed_rings(edit self) { @missed_rings = 0 }
+
 // Signs them out if they've missed too many.
 pub fn Interpreter.count_missed_ring(edit self) {
   @missed_rings += 1

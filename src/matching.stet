@@ -54,7 +54,15 @@ fn cost_of(person: Interpreter, language: Str, supplies: Map<Text, Supply>) -> C
 }
 
 fn is_available(person: Interpreter, at: Size, ticket: Ticket) -> Bool {
-  (person.is_free() and not ticket.missed.has(at)) or person.is_held_for(ticket.id)
+  person.is_held_for(ticket.id)
+    or (person.is_free() and not ticket.declined.has(at) and not ticket.missed.has(at))
+}
+
+// Says whether waiting could help: whether there would be a team if everyone were free.
+pub fn can_ever_serve(staff: [Interpreter], ticket: Ticket) -> Bool {
+  any at in 0..staff.size {
+    not ticket.declined.has(at) and staff[at].speaks(ticket.language) and staff[at].speaks(thai)
+  }
 }
 
 // Whoever is already held for the ticket keeps it, so that a ring isn't cut short for a better one.

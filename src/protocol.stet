@@ -4,10 +4,12 @@ import ./ticket { Request, Urgency }
 
 pub type Command =
   | request(Request)
+  | withdraw(ticket: Text)
   | end(ticket: Text)
   | sign_in(name: Text)
   | sign_out(name: Text)
   | accept(name: Text, ticket: Text)
+  | decline(name: Text, ticket: Text)
 
 // Why a line was refused. A refused line changes nothing.
 pub type Refusal =
@@ -16,15 +18,16 @@ pub type Refusal =
   | unknown_urgency
   | thai_requested
   | ticket_in_use
+  | unknown_ticket
   | not_connected
   | unknown_interpreter
   | not_ringing
 
 pub type Connection = direct(name: Text)
 
-pub type Release = unanswered | signed_out | closed
+pub type Release = unanswered | declined | signed_out | closed
 
-pub type Unmet = timed_out | shutdown
+pub type Unmet = no_interpreter | declined | timed_out | withdrawn | shutdown
 
 pub type Event =
   | started
@@ -50,10 +53,12 @@ pub fn parse(line: [u8]) -> Command? {
       language: roster.language_from(language),
       urgency: Urgency.from_name(urgency) else fail Refusal.unknown_urgency,
     })
+    ["withdraw", ticket] => :withdraw(ticket)
     ["end", ticket] => :end(ticket)
     ["in", name] => :sign_in(name)
     ["out", name] => :sign_out(name)
     ["accept", name, ticket] => :accept(name, ticket)
+    ["decline", name, ticket] => :decline(name, ticket)
     else => fail Refusal.unknown_command
   }
 }

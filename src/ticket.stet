@@ -12,6 +12,7 @@ pub data Ticket {
   urgency: Urgency,
   deadline: Duration,
   // Those who didn't answer. They wait until the others have been tried.
+  declined: Set<Size> = Set(),  // Those who said no, by position in the staff. That's final.
   missed: Set<Size> = Set(),
 }
 
