@@ -158,21 +158,38 @@ fn Board.end_call(edit self, call: Size) {
 }
 
 // Gives each ticket in turn the best team that's left, and connects those whose teams have
-// accepted.
+// accepted. A relay that hasn't started is chosen afresh too, so it gives way to a direct
+// interpreter who has become free.
 fn Board.dispatch(edit self) {
   var place = 0
   while place < @queue.size {
-    if @find_team(place) is some(team) {
-      if team.members().all(person => @staff[person].has_accepted(@queue[place].id)) {
-        @connect(place, team)
-        continue
-      }
-
-      @ring(place, team)
+    found = @find_team(place)
+    if found is some(team) and team.has_accepted(@staff, @queue[place].id) {
+      @connect(place, team)
+      continue
     }
 
-    place += 1
+    has_freed = @release_all_but(place, found)
+    if found is some(team) { @ring(place, team) }
+
+    // The more urgent tickets get the first chance at anyone who was let go.
+    place = if has_freed { 0 } else { place + 1 }
   }
+}
+
+// Lets go of those who are held for a ticket but aren't in its team. Says whether there were any.
+fn Board.release_all_but(edit self, place: Size, team: Team?) -> Bool {
+  ticket = @queue[place].id
+  kept = team?.members() else []
+  var has_freed = false
+  for person in 0..@staff.size {
+    if @staff[person].is_held_for(ticket) and not kept.has(person) {
+      @release(person, ticket, if team is none { :no_partner } else { :replaced })
+      has_freed = true
+    }
+  }
+
+  has_freed
 }
 
 // Those who missed the ring get another as soon as there's nobody else to try. If they were left
@@ -199,6 +216,10 @@ fn Board.connect(edit self, place: Size, team: Team) {
   for person in team.members() { @staff[person].start_call(ticket.id) }
   connection: Connection = match team {
     :direct(person) => :direct(@staff[person].name)
+    :relay(first, second) => {
+      shared = matching.shared_language(@staff[first], @staff[second]) else panic("a relay has one")
+      :relay(@staff[first].name, shared, @staff[second].name)
+    }
   }
 
   @calls.push(ticket.id)

@@ -151,3 +151,49 @@ test "the desk hears at once if nobody on the roster could help" {
   expect board.send("request A km emergency")
     == "queued A km emergency, unmet A km emergency no_interpreter"
 }
+
+test "a relay rings both at once, and starts when the second accepts" {
+  var board = board_of("bo th en, saw ksw en")
+  expect board.send("request A ksw urgent")
+    == "queued A ksw urgent, ring saw A ksw urgent, ring bo A ksw urgent"
+  (first, second) = each(("bo", "saw"), ("saw", "bo"))
+  expect board.send("accept {first} A") == ""
+  expect board.send("request B en emergency") == "queued B en emergency"
+  expect board.send("accept {second} A") == "connected A ksw urgent relay saw en bo"
+  expect board.send("end A") == "ended A, ring bo B en emergency"
+}
+
+test "whoever has accepted a relay stays while another partner is rung" {
+  var board = board_of("bo th en, cy th my, saw ksw en my")
+  _ = board.send("request A ksw urgent, accept saw A")
+  expect board.wait(20s) == "released bo A unanswered, ring cy A ksw urgent"
+  expect board.send("accept cy A") == "connected A ksw urgent relay saw my cy"
+}
+
+test "half a relay is let go if there's no partner, and goes to the most urgent ticket" {
+  var board = board_of("bo th en, saw ksw en")
+  _ = board.send("request A ksw urgent, accept bo A, request B en emergency, request C en routine")
+  expect board.send("out saw")
+    == "released saw A signed_out, released bo A no_partner, ring bo B en emergency"
+}
+
+test "a relay that hasn't started gives way to a direct interpreter" {
+  var board = board_of("ann th ksw, bo th en, saw ksw en")
+  _ = board.send("out ann, request A ksw urgent, accept bo A")
+  expect board.send("in ann")
+    == "released bo A replaced, released saw A replaced, ring ann A ksw urgent"
+  expect board.send("accept saw A") == "refused not_ringing accept saw A"
+}
+
+test "a relay is tried when the direct interpreter doesn't answer" {
+  var board = board_of("ann th ksw, bo th en, saw ksw en")
+  _ = board.send("request A ksw urgent")
+  expect board.wait(20s) == "released ann A unanswered, ring saw A ksw urgent, ring bo A ksw urgent"
+}
+
+test "withdrawing frees both halves of a relay" {
+  var board = board_of("bo th en, saw ksw en")
+  _ = board.send("request A ksw urgent, accept bo A")
+  expect board.send("withdraw A")
+    == "released bo A closed, released saw A closed, unmet A ksw urgent withdrawn"
+}

@@ -64,3 +64,17 @@ test "a ring goes on when someone better becomes free" {
   staff[0].ring("T", 20s)
   expect chosen(staff, "en") == "ann"
 }
+
+test "a relay needs a shared language, and has only two people" {
+  expect chosen(staff_of("ann th my, bo th en, saw ksw en"), "ksw") == "saw bo"
+  expect chosen(staff_of("bo th en, min my en, saw ksw my"), "ksw") == "nobody"
+}
+
+test "a direct interpreter is chosen before a relay, however scarce they are" {
+  expect chosen(staff_of("bo th en, saw ksw en, ann th ksw km"), "ksw") == "ann"
+}
+
+test "a relay saves rare skills on both sides, and in its shared language" {
+  expect chosen(staff_of("ann th en km, bo th en, eh ksw en mnw, saw ksw en"), "ksw") == "saw bo"
+  expect chosen(staff_of("ann th shn, bo th en, cy th en, saw ksw shn en"), "ksw") == "saw bo"
+}

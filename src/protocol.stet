@@ -23,9 +23,9 @@ pub type Refusal =
   | unknown_interpreter
   | not_ringing
 
-pub type Connection = direct(name: Text)
+pub type Connection = direct(name: Text) | relay(with_visitor: Text, shared: Text, with_staff: Text)
 
-pub type Release = unanswered | declined | signed_out | closed
+pub type Release = unanswered | declined | signed_out | replaced | no_partner | closed
 
 pub type Unmet = no_interpreter | declined | timed_out | withdrawn | shutdown
 
@@ -85,6 +85,8 @@ pub fn Event.line(self) -> Text {
     :released(name, ticket, reason) => "released {name} {ticket} {reason.name}"
     :away(name) => "away {name}"
     :connected(request, :direct(name)) => "connected {describe(request)} direct {name}"
+    :connected(request, :relay(first, shared, second)) =>
+      "connected {describe(request)} relay {first} {shared} {second}"
     :ended(ticket) => "ended {ticket}"
     :unmet(request, reason) => "unmet {describe(request)} {reason.name}"
     :refused(reason, line) => "refused {reason.name} {line}"
