@@ -1,12 +1,12 @@
 // The switchboard: who is waiting, who is being rung and who is in a call. It uses no ports. It's
 // told the time and the commands, and keeps a list of the events that follow from them.
-import ./interpreter { Interpreter }
+import ./interpreter { BreakRule, Interpreter, Period }
 import ./matching { Team }
 import ./protocol { Command, Connection, Event, Refusal, Release, Unmet }
 import ./roster
 import ./ticket { Request, Ticket }
 
-pub data Limits { ring_time: Duration, max_wait: Duration }
+pub data Limits { ring_time: Period, max_wait: Period, breaks: BreakRule }
 
 pub type Board {
   limits: Limits,
@@ -18,7 +18,7 @@ pub type Board {
 }
 
 pub fn Board.new(entries: [roster.Entry], limits: Limits) -> Board {
-  Board { limits, staff: entries.map(entry => Interpreter.new(entry)) }
+  Board { limits, staff: entries.map(entry => Interpreter.new(entry, limits.breaks)) }
 }
 
 // Returns what has happened since the last time that it was asked.
@@ -50,6 +50,8 @@ pub fn Board.advance(edit self, now: Duration) {
       if @staff[person].activity is :ringing(ticket, until) and until <= now {
         @miss_ring(person, ticket)
       }
+
+      if @staff[person].return_from_break(now) { @events.push(:back(@staff[person].name)) }
     }
 
     @dispatch()
@@ -153,7 +155,9 @@ fn Board.end_call(edit self, call: Size) {
   ticket = @calls.remove(call)
   @events.push(:ended(ticket))
   for edit person in @staff {
-    if person.is_in_call_for(ticket) { person.end_call(@now) }
+    if not person.is_in_call_for(ticket) { continue }
+    person.end_call(@now)
+    if person.activity is :on_break(until) { @events.push(:on_break(person.name, until - @now)) }
   }
 }
 
@@ -213,7 +217,7 @@ fn Board.ring(edit self, place: Size, team: Team) {
 
 fn Board.connect(edit self, place: Size, team: Team) {
   ticket = @queue.remove(place)
-  for person in team.members() { @staff[person].start_call(ticket.id) }
+  for person in team.members() { @staff[person].start_call(ticket.id, @now) }
   connection: Connection = match team {
     :direct(person) => :direct(@staff[person].name)
     :relay(first, second) => {

@@ -1,4 +1,8 @@
-const limits = Limits { ring_time: 20s, max_wait: 15m }
+const limits = Limits {
+  ring_time: 20s,
+  max_wait: 15m,
+  breaks: BreakRule { work_limit: 45m, break_time: 10m },
+}
 
 // Everyone is signed in. In these tests, commas separate lines.
 fn board_of(lines: Str) -> Board {
@@ -17,6 +21,13 @@ fn Board.send(edit self, lines: Str) -> Text {
 fn Board.wait(edit self, time: Duration) -> Text {
   @advance(@now + time)
   @heard()
+}
+
+// Has ann take a call of this length, and returns what happens when it ends.
+fn Board.work(edit self, length: Duration) -> Text {
+  expect @send("request W my routine, accept ann W").ends_with("direct ann")
+  expect @wait(length) == ""
+  @send("end W")
 }
 
 test "a call starts when its interpreter accepts, and they're free again when it ends" {
@@ -196,4 +207,34 @@ test "withdrawing frees both halves of a relay" {
   _ = board.send("request A ksw urgent, accept bo A")
   expect board.send("withdraw A")
     == "released bo A closed, released saw A closed, unmet A ksw urgent withdrawn"
+}
+
+test "reaching the limit brings a whole break, even with an emergency waiting" {
+  var board = board_of("ann th my")
+  expect board.work(45m) == "ended W, break ann 600s"
+  expect board.send("request A my emergency, out ann, in ann") == "queued A my emergency"
+  expect board.wait(10m - 1us) == ""
+  expect board.wait(1us) == "back ann, ring ann A my emergency"
+  expect board.send("accept ann A, end A").ends_with("ended A")
+}
+
+test "calls add up across short pauses" {
+  var board = board_of("ann th my")
+  expect board.work(45m - 1us) == "ended W"
+  _ = board.wait(10m - 1us)
+  expect board.work(1us) == "ended W, break ann 600s"
+}
+
+test "a pause as long as a break starts the count again" {
+  var board = board_of("ann th my")
+  expect board.work(44m) == "ended W"
+  _ = board.wait(10m)
+  expect board.work(44m) == "ended W"
+}
+
+test "a long relay isn't cut off, and both get a break when it's withdrawn" {
+  var board = board_of("bo th en, saw ksw en")
+  _ = board.send("request A ksw urgent, accept bo A, accept saw A")
+  expect board.wait(3h) == ""
+  expect board.send("withdraw A") == "ended A, break bo 600s, break saw 600s"
 }

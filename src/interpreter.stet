@@ -5,23 +5,30 @@ import ./roster
 // Someone who misses this many rings in a row has probably walked away.
 const max_missed_rings = 3
 
+pub type Period = Duration where it > 0s, "must be more than 0s"
+
+pub data BreakRule { work_limit: Period, break_time: Period }
+
 pub type Activity =
   | idle
   | ringing(ticket: Text, until: Duration)
   | accepted(ticket: Text)
-  | in_call(ticket: Text)
+  | in_call(ticket: Text, since: Duration)
+  | on_break(until: Duration)
 
 pub type Interpreter {
   pub readonly name: Text,
   pub readonly languages: List<Text>,
+  pub readonly rule: BreakRule,
   pub readonly is_signed_in: Bool = false,
   pub readonly activity: Activity = :idle,
   pub readonly last_call_ended: Duration? = none,
+  pub readonly worked: Duration = 0s,  // Time in calls since the last pause as long as a break.
   missed_rings: Int = 0,
 }
 
-pub fn Interpreter.new(entry: roster.Entry) -> Interpreter {
-  Interpreter { name: entry.name, languages: entry.languages }
+pub fn Interpreter.new(entry: roster.Entry, rule: BreakRule) -> Interpreter {
+  Interpreter { name: entry.name, languages: entry.languages, rule }
 }
 
 pub fn Interpreter.speaks(self, language: Str) -> Bool { @languages.has(language) }
@@ -30,8 +37,8 @@ pub fn Interpreter.is_free(self) -> Bool { @is_signed_in and @activity is :idle 
 
 pub fn Interpreter.assignment(self) -> Str? {
   match @activity {
-    :ringing(ticket, _) | :accepted(ticket) | :in_call(ticket) => ticket
-    :idle => none
+    :ringing(ticket, _) | :accepted(ticket) | :in_call(ticket, _) => ticket
+    :idle | :on_break(_) => none
   }
 }
 
@@ -49,14 +56,14 @@ pub fn Interpreter.has_accepted(self, ticket: Str) -> Bool {
 }
 
 pub fn Interpreter.is_in_call_for(self, ticket: Str) -> Bool {
-  @activity is :in_call(held) and held == ticket
+  @activity is :in_call(held, _) and held == ticket
 }
 
 // When their activity will change by itself.
 pub fn Interpreter.deadline(self) -> Duration? {
   match @activity {
-    :ringing(_, until) => until
-    :idle | :accepted(_) | :in_call(_) => none
+    :ringing(_, until) | :on_break(until) => until
+    :idle | :accepted(_) | :in_call(_, _) => none
   }
 }
 
@@ -94,15 +101,25 @@ pub fn Interpreter.release(edit self, ticket: Str) {
   @activity = :idle
 }
 
-pub fn Interpreter.start_call(edit self, ticket: Str) {
+pub fn Interpreter.start_call(edit self, ticket: Str, now: Duration) {
   require @has_accepted(ticket)
 
-  @activity = :in_call(ticket)
+  @activity = :in_call(ticket, now)
 }
 
 pub fn Interpreter.end_call(edit self, now: Duration) {
-  require @activity is :in_call(_)
-
-  @activity = :idle
+  :in_call(_, since) = @activity else panic("only a call can end")
+  if @last_call_ended is some(ended) and since - ended >= @rule.break_time { @worked = 0s }
+  @worked += now - since
   @last_call_ended = now
+  @activity = if @worked >= @rule.work_limit { :on_break(now + @rule.break_time) } else { :idle }
+}
+
+// Ends their break if it's over, and says whether it did.
+pub fn Interpreter.return_from_break(edit self, now: Duration) -> Bool {
+  :on_break(until) = @activity else return false
+  if now < until { return false }
+  @activity = :idle
+  @worked = 0s
+  true
 }

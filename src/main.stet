@@ -7,16 +7,19 @@ import io
 import sockets
 import system
 import ./board { Board, Limits }
+import ./interpreter { BreakRule, Period }
 import ./roster
 import ./worker
 
 // Connects waiting visitors with interpreters. Reads commands on standard input, and prints and
 // logs what happens.
 data Options {
-  roster: cli.File,         // the interpreters, one on each line: a name and their languages
-  log_folder: cli.File,     // where to keep calls.log
-  ring_time: Period = 20s,  // how long to ring someone before moving on
-  max_wait: Period = 15m,   // how long a ticket may wait before it's unmet
+  roster: cli.File,          // the interpreters, one on each line: a name and their languages
+  log_folder: cli.File,      // where to keep calls.log
+  ring_time: Period = 20s,   // how long to ring someone before moving on
+  max_wait: Period = 15m,    // how long a ticket may wait before it's unmet
+  work_limit: Period = 45m,  // how much continuous time in calls brings a break
+  break_time: Period = 10m,  // how long a break lasts
 }
 
 Options is cli.Cli {
@@ -24,15 +27,20 @@ Options is cli.Cli {
   log_folder as "--log-folder FOLDER"
   ring_time as "--ring-time TIME"
   max_wait as "--max-wait TIME"
+  work_limit as "--work-limit TIME"
+  break_time as "--break-time TIME"
 }
-
-type Period = Duration where it > 0s, "must be more than 0s"
 
 // After a signal, a stalled reader can hold the worker up for 5 s. The rest is for the log.
 const grace = 10s
 
 fn report(exit_code: u8, message: Str) -> u8 {
   io.report(exit_code, "interpreter-queue: {system.unquoted_line(message)}")
+}
+
+fn Options.limits(self) -> Limits {
+  breaks = BreakRule { work_limit: @work_limit, break_time: @break_time }
+  Limits { ring_time: @ring_time, max_wait: @max_wait, breaks }
 }
 
 fn start(options: Options) -> u8 {
@@ -49,8 +57,7 @@ fn start(options: Options) -> u8 {
     )
   }
 
-  var board =
-    Board.new(entries, Limits { ring_time: options.ring_time, max_wait: options.max_wait })
+  var board = Board.new(entries, options.limits())
   worker.run(edit board, "{folder}/calls.log") catch e { return report(1, e.message()) }
   0
 }

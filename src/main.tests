@@ -131,3 +131,16 @@ test "several rings and waits run out side by side, with no input" with scenario
     ]
   })
 }
+
+test "the end of a break rings for whoever is waiting" with scenarios {
+  with_worker(() => {
+    process = start_command("{arguments} --work-limit 5m --break-time 2m")
+    send(process, "in ann, request A my urgent, accept ann A")
+    wait(5m)
+    send(process, "request B my urgent, end A")
+    wait(119s)
+    expect events_in(process.stdout()).ends_with("ended A, break ann 120s")
+    wait(2s)
+    expect events_in(process.stdout()).ends_with("back ann, ring ann B my urgent")
+  })
+}

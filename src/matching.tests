@@ -1,9 +1,11 @@
+import ./interpreter { BreakRule }
 import ./roster
 import ./ticket { Request }
 
 // Everyone is signed in. Commas separate the roster's lines.
 fn staff_of(lines: Str) -> List<Interpreter> {
-  var staff = roster.parse(lines.replace(",", "\n")).map(entry => Interpreter.new(entry))
+  rule = BreakRule { work_limit: 45m, break_time: 10m }
+  var staff = roster.parse(lines.replace(",", "\n")).map(entry => Interpreter.new(entry, rule))
   for edit person in staff { person.sign_in() }
   staff
 }
@@ -53,7 +55,7 @@ test "among equals, it's whoever has gone longest without a call" {
   for (at, ended, next) in [(0, 0s, "bo"), (1, 2m, "ann"), (0, 3m, "bo")] {
     staff[at].ring("earlier", 20s)
     staff[at].accept("earlier")
-    staff[at].start_call("earlier")
+    staff[at].start_call("earlier", ended)
     staff[at].end_call(ended)
     expect chosen(staff, "en") == next
   }

@@ -37,6 +37,8 @@ pub type Event =
   | away(name: Text)
   | connected(Request, Connection)
   | ended(ticket: Text)
+  | on_break(name: Text, Duration)
+  | back(name: Text)
   | unmet(Request, Unmet)
   | refused(Refusal, line: Text)
 
@@ -88,6 +90,8 @@ pub fn Event.line(self) -> Text {
     :connected(request, :relay(first, shared, second)) =>
       "connected {describe(request)} relay {first} {shared} {second}"
     :ended(ticket) => "ended {ticket}"
+    :on_break(name, length) => "break {name} {length}"
+    :back(name) => "back {name}"
     :unmet(request, reason) => "unmet {describe(request)} {reason.name}"
     :refused(reason, line) => "refused {reason.name} {line}"
   }
