@@ -1,12 +1,12 @@
 // The switchboard: who is waiting, who is being rung and who is in a call. It uses no ports. It's
 // told the time and the commands, and keeps a list of the events that follow from them.
-import ./interpreter { BreakRule, Interpreter, Period }
+import ./interpreter { Interpreter, Period }
 import ./matching { Team }
 import ./protocol { Command, Connection, Event, Refusal, Release, Unmet }
 import ./roster
 import ./ticket { Request, Ticket }
 
-pub data Limits { ring_time: Period, max_wait: Period, breaks: BreakRule }
+pub data Limits { ring_time: Period, max_wait: Period }
 
 pub type Board {
   limits: Limits,
@@ -17,9 +17,7 @@ pub type Board {
   events: List<Event> = [],
 }
 
-pub fn Board.new(entries: [roster.Entry], limits: Limits) -> Board {
-  Board { limits, staff: entries.map(entry => Interpreter.new(entry, limits.breaks)) }
-}
+pub fn Board.new(take staff: List<Interpreter>, limits: Limits) -> Board { Board { limits, staff } }
 
 // Returns what has happened since the last time that it was asked.
 pub fn Board.take_events(edit self) -> List<Event> { replace(edit @events, []) }

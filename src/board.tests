@@ -1,12 +1,12 @@
-const limits = Limits {
-  ring_time: 20s,
-  max_wait: 15m,
-  breaks: BreakRule { work_limit: 45m, break_time: 10m },
-}
+import ./interpreter { BreakRule }
+
+const limits = Limits { ring_time: 20s, max_wait: 15m }
+const rule = BreakRule { work_limit: 45m, break_time: 10m }
 
 // Everyone is signed in. In these tests, commas separate lines.
 fn board_of(lines: Str) -> Board {
-  var board = Board.new(roster.parse(lines.replace(",", "\n")), limits)
+  staff = roster.parse(lines.replace(",", "\n")).map(entry => Interpreter.new(entry, rule))
+  var board = Board.new(staff, limits)
   for edit person in board.staff { person.sign_in() }
   board
 }

@@ -109,10 +109,21 @@ pub fn Interpreter.start_call(edit self, ticket: Str, now: Duration) {
 
 pub fn Interpreter.end_call(edit self, now: Duration) {
   :in_call(_, since) = @activity else panic("only a call can end")
-  if @last_call_ended is some(ended) and since - ended >= @rule.break_time { @worked = 0s }
-  @worked += now - since
-  @last_call_ended = now
-  @activity = if @worked >= @rule.work_limit { :on_break(now + @rule.break_time) } else { :idle }
+  @add_work(since, now)
+}
+
+// Counts a call that they took before this worker started.
+pub fn Interpreter.recall_call(edit self, since: Duration, ended: Duration) {
+  require @assignment() is none
+
+  @add_work(since, ended)
+}
+
+fn Interpreter.add_work(edit self, since: Duration, ended: Duration) {
+  if @last_call_ended is some(last) and since - last >= @rule.break_time { @worked = 0s }
+  @worked += ended - since
+  @last_call_ended = ended
+  @activity = if @worked >= @rule.work_limit { :on_break(ended + @rule.break_time) } else { :idle }
 }
 
 // Ends their break if it's over, and says whether it did.

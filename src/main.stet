@@ -6,8 +6,8 @@ import cli
 import io
 import sockets
 import system
-import ./board { Board, Limits }
-import ./interpreter { BreakRule, Period }
+import ./board { Limits }
+import ./interpreter { BreakRule, Interpreter, Period }
 import ./roster
 import ./worker
 
@@ -38,27 +38,25 @@ fn report(exit_code: u8, message: Str) -> u8 {
   io.report(exit_code, "interpreter-queue: {system.unquoted_line(message)}")
 }
 
-fn Options.limits(self) -> Limits {
-  breaks = BreakRule { work_limit: @work_limit, break_time: @break_time }
-  Limits { ring_time: @ring_time, max_wait: @max_wait, breaks }
-}
-
 fn start(options: Options) -> u8 {
   text = io.read_text(options.roster.path()) catch e { return report(2, "{e}") }
   entries = roster.parse(text) catch e { return report(2, "{options.roster}: {e.message()}") }
+  rule = BreakRule { work_limit: options.work_limit, break_time: options.break_time }
+  staff = entries.map(entry => Interpreter.new(entry, rule))
 
   // Two workers would each give the same people an assignment.
   folder = options.log_folder.path()
   io.make_folders(folder) catch e { return report(2, "{e}") }
   _lock = io.lock("{folder}/", 0s) catch e {
-    return report(
-      2,
-      if e.reason is :busy { "another worker is using {options.log_folder}" } else { "{e}" },
-    )
+    if e.reason is :busy {
+      return report(2, "another worker is using {options.log_folder}")
+    }
+
+    return report(2, "{e}")
   }
 
-  var board = Board.new(entries, options.limits())
-  worker.run(edit board, "{folder}/calls.log") catch e { return report(1, e.message()) }
+  limits = Limits { ring_time: options.ring_time, max_wait: options.max_wait }
+  worker.run(staff, limits, "{folder}/calls.log") catch e { return report(1, e.message()) }
   0
 }
 

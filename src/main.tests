@@ -144,3 +144,38 @@ test "the end of a break rings for whoever is waiting" with scenarios {
     expect events_in(process.stdout()).ends_with("back ann, ring ann B my urgent")
   })
 }
+
+test "after a kill, the next run closes the open tickets and keeps the break" with scenarios {
+  with_worker(() => {
+    first = start_command(arguments)
+    send(first, "in ann, request A my urgent, accept ann A")
+    wait(50m)
+    send(first, "end A, request B my urgent")
+    first.signal(:kill)
+    wait(4m)
+
+    second = start_command(arguments)
+    send(second, "in ann, request C my urgent")
+    expect events_in(second.stdout()).starts_with("started, unmet B my urgent shutdown, break ann")
+    wait(359s)
+    expect events_in(second.stdout()).ends_with("queued C my urgent")
+    wait(2s)
+    expect events_in(second.stdout()).ends_with("back ann, ring ann C my urgent")
+  })
+}
+
+test "whatever fails, each announced ticket has one outcome after a restart" with scenarios {
+  with_worker(() => {
+    input = "in ann\nrequest A my urgent\naccept ann A\nrequest B my urgent\n"
+    printed = simulate(() => run_command(arguments, input: input).stdout)
+    expect run_command(arguments).exit_code == 0
+    for line in printed.lines() { expect log().contains(line) }
+    for ticket in ["A", "B"] {
+      if printed.contains("queued {ticket}") {
+        expect log().count("connected {ticket} my urgent direct ann\n")
+            + log().count("unmet {ticket} my urgent shutdown\n")
+          == 1
+      }
+    }
+  })
+}

@@ -4,7 +4,9 @@ import streams
 import system
 import tasks
 import time
-import ./board { Board }
+import ./board { Board, Limits }
+import ./history { History }
+import ./interpreter { Interpreter }
 import ./protocol { Event }
 
 pub type Failure = input(Text) | log(io.Error) | output(io.Error)
@@ -19,9 +21,11 @@ pub fn Failure.message(self) -> Text {
 
 // Returns when the input ends or the task is canceled. Unless the log itself has failed, every
 // ticket has an outcome there by then.
-pub fn run(edit board: Board, log: Path) {
+pub fn run(take staff: List<Interpreter>, limits: Limits, log: Path) {
+  (recalled, leftovers) = read_history(staff, log).finish()
+  var board = Board.new(recalled, limits)
   {
-    publish([:started], log)
+    publish([Event.started] + leftovers, log)
     serve(edit board, log)
   } catch failure {
     // A log with a gap in it would mislead, so nothing is added after a failed write.
@@ -35,6 +39,15 @@ pub fn run(edit board: Board, log: Path) {
 
   board.shut_down()
   publish(board.take_events(), log)
+}
+
+fn read_history(take staff: List<Interpreter>, log: Path) -> History {
+  var history = History.new(staff, Clock.now())
+  io.open(log).each_line(line => history.read_line(line)) catch e {
+    if e.reason is not :missing { fail Failure.log(e) }
+  }
+
+  history
 }
 
 fn serve(edit board: Board, log: Path) {
