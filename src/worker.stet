@@ -66,13 +66,15 @@ fn serve(edit board: Board, log: Path) {
       :malformed => fail Failure.input("the read broke")
     }
 
-    now = Clock.monotonic() - started
-    board.advance(now)
-    while lines.next_from_buffer(edit chunk, has_ended) catch _ { panic("lines have no limit") } {
-      board.handle_line(lines.line(), now)
-    }
-
+    board.advance(Clock.monotonic() - started)
     publish(board.take_events(), log)
+
+    // Each line is answered before the next, or in a burst a ring could run out before it's sent.
+    while lines.next_from_buffer(edit chunk, has_ended) catch _ { panic("lines have no limit") } {
+      if tasks.is_canceled() { return }
+      board.handle_line(lines.line(), Clock.monotonic() - started)
+      publish(board.take_events(), log)
+    }
   }
 }
 
