@@ -26,6 +26,29 @@ pub type Interpreter {
   pub readonly worked: Duration = 0s,  // Time in calls since the last pause as long as a break.
   missed_rings: Int = 0,
 }
+  // Nobody goes from one assignment to another without being let go in between.
+  claim every method {
+    if (old self).assignment() is some(had) and @assignment() is some(has) { has == had }
+  }
+
+  // Nobody is put in a call that they haven't accepted.
+  claim every method {
+    if @activity is :in_call(ticket, _) {
+      (old self).has_accepted(ticket) or @activity == old @activity
+    }
+  }
+
+  // Whoever has reached the limit is on a break, which runs in full from the end of their last
+  // call.
+  claim (@worked >= @rule.work_limit) == (@activity is :on_break(_))
+  claim if @activity is :on_break(until) {
+    @last_call_ended is some(ended) and until == ended + @rule.break_time
+  }
+
+  // Nothing else shortens a break or forgets minutes. The methods left out have their own claims.
+  claim every method except [end_call, recall_call, add_work, return_from_break] {
+    @worked == old @worked and @last_call_ended == old @last_call_ended and @rule == old @rule
+  }
 
 pub fn Interpreter.new(entry: roster.Entry, rule: BreakRule) -> Interpreter {
   Interpreter { name: entry.name, languages: entry.languages, rule }
@@ -108,6 +131,8 @@ pub fn Interpreter.start_call(edit self, ticket: Str, now: Duration) {
 }
 
 pub fn Interpreter.end_call(edit self, now: Duration) {
+  claim (old @activity) is :in_call(_, began) and @has_counted(old self, began, now)
+
   :in_call(_, since) = @activity else panic("only a call can end")
   @add_work(since, now)
 }
@@ -115,11 +140,32 @@ pub fn Interpreter.end_call(edit self, now: Duration) {
 // Counts a call that they took before this worker started.
 pub fn Interpreter.recall_call(edit self, since: Duration, ended: Duration) {
   require @assignment() is none
+  claim @has_counted(old self, since, ended)
 
   @add_work(since, ended)
 }
 
+// A call adds to the earlier ones, unless the pause before it was as long as a break.
+spec fn Interpreter.has_counted(
+  self,
+  before: Interpreter,
+  since: Duration,
+  ended: Duration,
+) -> Bool {
+  is_continuous = if before.last_call_ended is some(last) {
+    since - last < before.rule.break_time
+  } else {
+    true
+  }
+
+  @worked == (if is_continuous { before.worked } else { 0s }) + (ended - since)
+    and @last_call_ended == ended
+    and @rule == before.rule
+}
+
 fn Interpreter.add_work(edit self, since: Duration, ended: Duration) {
+  claim @has_counted(old self, since, ended)
+
   if @last_call_ended is some(last) and since - last >= @rule.break_time { @worked = 0s }
   @worked += ended - since
   @last_call_ended = ended
@@ -128,6 +174,9 @@ fn Interpreter.add_work(edit self, since: Duration, ended: Duration) {
 
 // Ends their break if it's over, and says whether it did.
 pub fn Interpreter.return_from_break(edit self, now: Duration) -> Bool {
+  claim result == ((old @activity) is :on_break(end) and now >= end)
+  claim if result { @activity is :idle } else { self == old self }
+
   :on_break(until) = @activity else return false
   if now < until { return false }
   @activity = :idle

@@ -80,6 +80,8 @@ fn serve(edit board: Board, log: Path) {
 
 // The log comes first, so that nobody acts on something that it doesn't have.
 fn publish(events: [Event], log: Path) {
+  claim before io.write_stdout(printed) { io.append_lines(lines: printed) returned _ }
+
   if events.is_empty() { return }
   lines = lines_for(events)
   record(lines, log)
