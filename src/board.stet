@@ -197,6 +197,9 @@ fn Board.release_all_but(edit self, place: Size, team: Team?) -> Bool {
 // Those who missed the ring get another as soon as there's nobody else to try. If they were left
 // free, a less urgent ticket could take them.
 fn Board.find_team(edit self, place: Size) -> Team? {
+  claim place < @queue.size
+  claim if result is some(found) { matching.is_proper(found, @staff, @queue[place]) }
+
   team = matching.choose_team(@staff, @queue[place])
   if team is not none or @queue[place].missed.is_empty() { return team }
   @queue[place].missed.clear()
@@ -213,7 +216,15 @@ fn Board.ring(edit self, place: Size, team: Team) {
   }
 }
 
+// Every call starts here, so a relay's conditions hold when it starts and not only when it's rung.
 fn Board.connect(edit self, place: Size, team: Team) {
+  proved require place < @queue.size and matching.is_proper(team, @staff, @queue[place])
+  proved require match team {
+    :direct(person) => @staff[person].has_accepted(@queue[place].id)
+    :relay(first, second) =>
+      @staff[first].has_accepted(@queue[place].id) and @staff[second].has_accepted(@queue[place].id)
+  }
+
   ticket = @queue.remove(place)
   for person in team.members() { @staff[person].start_call(ticket.id, @now) }
   connection: Connection = match team {

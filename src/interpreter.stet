@@ -98,13 +98,13 @@ pub fn Interpreter.sign_in(edit self) {
 pub fn Interpreter.sign_out(edit self) { @is_signed_in = false }
 
 pub fn Interpreter.ring(edit self, ticket: Str, until: Duration) {
-  require @is_free()
+  proved require @is_free()
 
   @activity = :ringing(ticket, until)
 }
 
 pub fn Interpreter.accept(edit self, ticket: Str) {
-  require @is_rung_for(ticket)
+  proved require @is_rung_for(ticket)
 
   @activity = :accepted(ticket)
   @missed_rings = 0
@@ -125,7 +125,7 @@ pub fn Interpreter.release(edit self, ticket: Str) {
 }
 
 pub fn Interpreter.start_call(edit self, ticket: Str, now: Duration) {
-  require @has_accepted(ticket)
+  proved require @has_accepted(ticket)
 
   @activity = :in_call(ticket, now)
 }

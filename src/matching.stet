@@ -69,6 +69,11 @@ fn is_direct(person: Interpreter, language: Str) -> Bool {
 
 // The first interpreter speaks with the visitor, and the second with the hospital's staff.
 fn can_relay(first: Interpreter, second: Interpreter, language: Str) -> Bool {
+  claim result
+    == (first.languages.has(language)
+      and second.languages.has("th")
+      and any shared in first.languages { second.languages.has(shared) })
+
   first.speaks(language) and second.speaks(thai) and shared_language(first, second) is not none
 }
 
@@ -78,6 +83,16 @@ pub fn shared_language(first: Interpreter, second: Interpreter) -> Str? {
 
 // Every relay that these people could form. None of them may be a direct interpreter.
 fn relays_among(staff: [Interpreter], people: [Size], language: Str) -> List<(Size, Size)> {
+  claim every pair in result {
+    people.has(pair.0) and people.has(pair.1) and can_relay(staff[pair.0], staff[pair.1], language)
+  }
+
+  claim if result.is_empty() {
+    every a in people {
+      every b in people { not can_relay(staff[a], staff[b], language) }
+    }
+  }
+
   var relays = List<(Size, Size)>()
   for first in people {
     if not staff[first].speaks(language) { continue }
@@ -90,6 +105,11 @@ fn relays_among(staff: [Interpreter], people: [Size], language: Str) -> List<(Si
 }
 
 fn people_where(staff: [Interpreter], is_wanted: fn(Size) -> Bool) -> List<Size> {
+  claim every person in result { person < staff.size and is_wanted(person) }
+  claim every person in 0..staff.size {
+    if is_wanted(person) { result.has(person) }
+  }
+
   var people = List<Size>()
   for at in 0..staff.size {
     if is_wanted(at) { people.push(at) }
@@ -105,13 +125,63 @@ pub fn can_ever_serve(staff: [Interpreter], ticket: Ticket) -> Bool {
     or not relays_among(staff, willing, ticket.language).is_empty()
 }
 
+// Someone could take a ticket if they're kept for it already, or are signed in with nothing to do
+// and haven't passed it up.
+spec fn could_take(staff: [Interpreter], at: Int, ticket: Ticket) -> Bool {
+  if not 0 <= at < staff.size { return false }
+  match staff[at].activity {
+    :idle => staff[at].is_signed_in and not ticket.declined.has(at) and not ticket.missed.has(at)
+    :ringing(id, _) | :accepted(id) => id == ticket.id
+    :in_call(_, _) | :on_break(_) => false
+  }
+}
+
+spec fn could_take_alone(staff: [Interpreter], at: Int, ticket: Ticket) -> Bool {
+  could_take(staff, at, ticket)
+    and staff[at].languages.has(ticket.language)
+    and staff[at].languages.has("th")
+}
+
+spec fn could_take_together(staff: [Interpreter], first: Int, second: Int, ticket: Ticket) -> Bool {
+  could_take(staff, first, ticket)
+    and could_take(staff, second, ticket)
+    and staff[first].languages.has(ticket.language)
+    and staff[second].languages.has("th")
+    and any language in staff[first].languages { staff[second].languages.has(language) }
+}
+
+// The visitor will be understood, and only gets a relay if no direct interpreter is available.
+pub spec fn is_proper(team: Team, staff: [Interpreter], ticket: Ticket) -> Bool {
+  match team {
+    :direct(person) => could_take_alone(staff, person, ticket)
+    :relay(first, second) => first != second
+      and could_take_together(staff, first, second, ticket)
+      and every at in 0..staff.size { not could_take_alone(staff, at, ticket) }
+  }
+}
+
 pub fn choose_team(staff: [Interpreter], ticket: Ticket) -> Team? {
+  claim if result is some(team) { is_proper(team, staff, ticket) }
+
+  // If there's a team, one is found. A direct interpreter counts as both halves here.
+  claim if result is none {
+    every a in 0..staff.size {
+      every b in 0..staff.size { not could_take_together(staff, a, b, ticket) }
+    }
+  }
+
   available = people_where(staff, at => is_available(staff[at], at, ticket))
+  prove every at in available { could_take(staff, at, ticket) }
+  prove every at in 0..staff.size {
+    if could_take(staff, at, ticket) { available.has(at) }
+  }
+
   direct = available.filter(at => is_direct(staff[at], ticket.language))
   if not direct.is_empty() {
     return :direct(cheapest_direct(staff, direct, ticket.language))
   }
 
+  prove every at in 0..staff.size { not could_take_alone(staff, at, ticket) }
   relays = relays_among(staff, available, ticket.language)
   if relays.is_empty() { return none }
   (first, second) = cheapest_relay(staff, relays, ticket.language)
@@ -120,6 +190,8 @@ pub fn choose_team(staff: [Interpreter], ticket: Ticket) -> Team? {
 
 // Whoever is already held for the ticket keeps it, so that a ring isn't cut short for a better one.
 fn cheapest_direct(staff: [Interpreter], people: [Size], language: Str) -> Size {
+  claim people.has(result)
+
   supplies = supply_by_language(staff)
   people.min_by(at => (staff[at].is_free(), cost_of(staff[at], language, supplies)))
     else panic("there's someone to choose")
@@ -128,6 +200,8 @@ fn cheapest_direct(staff: [Interpreter], people: [Size], language: Str) -> Size 
 // A relay keeps as many of those already held as it can. After that it's judged by the scarcer of
 // its two people, and then by the other.
 fn cheapest_relay(staff: [Interpreter], relays: [(Size, Size)], language: Str) -> (Size, Size) {
+  claim relays.has(result)
+
   supplies = supply_by_language(staff)
   costs = staff.map(person => cost_of(person, language, supplies))
   relays.min_by(((first, second)) => {
