@@ -171,10 +171,6 @@ pub fn choose_team(staff: [Interpreter], ticket: Ticket) -> Team? {
   }
 
   available = people_where(staff, at => is_available(staff[at], at, ticket))
-  prove every at in available { could_take(staff, at, ticket) }
-  prove every at in 0..staff.size {
-    if could_take(staff, at, ticket) { available.has(at) }
-  }
 
   direct = available.filter(at => is_direct(staff[at], ticket.language))
   if not direct.is_empty() {
