@@ -38,6 +38,11 @@ pub type Interpreter {
     }
   }
 
+  // Only their own answer counts as accepting.
+  claim every method except [accept] {
+    if @activity is :accepted(_) { @activity == old @activity }
+  }
+
   // Whoever has reached the limit is on a break, which runs in full from the end of their last
   // call.
   claim (@worked >= @rule.work_limit) == (@activity is :on_break(_))
@@ -75,6 +80,8 @@ pub fn Interpreter.is_rung_for(self, ticket: Str) -> Bool {
 }
 
 pub fn Interpreter.has_accepted(self, ticket: Str) -> Bool {
+  claim if result { @activity is :accepted(id) and id == ticket }
+
   @activity is :accepted(held) and held == ticket
 }
 

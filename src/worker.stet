@@ -22,6 +22,8 @@ pub fn Failure.message(self) -> Text {
 // Returns when the input ends or the task is canceled. Unless the log itself has failed, every
 // ticket has an outcome there by then.
 pub fn run(take staff: List<Interpreter>, limits: Limits, log: Path) {
+  claim never uses Stdout except [publish]
+
   (recalled, leftovers) = read_history(staff, log).finish()
   var board = Board.new(recalled, limits)
   {
